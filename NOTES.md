@@ -1,0 +1,23 @@
+# Notes
+
+## Open questions about the spec
+- **Is a data edge exactly on the window's border "within" it?** Taken as no. Its slack is 0, and
+  timing tools count a slack of 0 as met.
+- **Which formats, and which simulator?** The spec names none, so the netlist, the corner list and
+  the trace are small line formats of our own, and the user names the simulator. A real one needs a
+  wrapper script.
+- **Where do setup and hold times come from?** They differ by corner, so the corner list gives them,
+  for each type of flip-flop.
+- **Does a trace that exercises nothing pass?** If no flip-flop has both an active clock edge and a
+  data edge, there's no worst slack, and the corner is unknown. If only some lack them, the report
+  names those, and the corner can still pass.
+- **What's the overall verdict when it isn't pass?** Fail if any corner failed, or else unknown.
+
+## Rules that must always hold
+1. A corner never passes if a data edge lies within setup before, or hold after, an active clock
+   edge of any flip-flop.
+2. A corner's worst slack is the smallest slack of any pair of edges in that corner.
+3. Every violating data edge is reported, and no other.
+4. A corner that crashed, timed out or left a truncated trace is unknown, and never passes.
+5. The overall verdict is pass only if every corner passed.
+6. All corners run at once, and the verdict comes only after every simulator has exited.
