@@ -1,0 +1,108 @@
+// The setup-hold check of one flip-flop. All times are in picoseconds.
+
+// Over eleven days, and small enough that every slack fits in an Int.
+pub const max_time = 1_000_000_000_000_000_000
+
+pub type Time = Int where 0 <= it <= max_time
+
+// Cell libraries often give a negative setup or hold time.
+pub type Margin = Int where -max_time <= it <= max_time
+
+// How long data has to be stable before and after an active clock edge.
+pub data Window { setup: Margin, hold: Margin } where setup + hold > 0
+
+pub type Side = setup | hold
+
+// A clock edge and a data edge, with the side of the window that sets their slack.
+pub data Pair { clock: Time, data: Time, side: Side, slack: Int }
+
+// `worst_slack` is none if there was no pair of edges to check.
+pub data Findings { worst_slack: Int?, violations: List<Pair> }
+
+// The spec's words: the data edge lies within setup before, or hold after, the clock edge.
+pub spec fn violates(window: Window, clock: Int, data: Int) -> Bool {
+  clock - window.setup < data <= clock or clock <= data < clock + window.hold
+}
+
+// How far the data edge is from the window's border on its side of the clock edge. An edge at the
+// very time of the clock edge is on both sides.
+pub spec fn slack(window: Window, clock: Int, data: Int) -> Int {
+  if data < clock { return clock - window.setup - data }
+  if data > clock { return data - (clock + window.hold) }
+  -max(window.setup, window.hold)
+}
+
+fn measure(window: Window, clock: Time, data: Time) -> Pair {
+  claim result.clock == clock and result.data == data
+  claim result.slack == slack(window, clock, data)
+  claim (result.slack < 0) == violates(window, clock, data)
+  claim if data != clock { (result.side is :setup) == (data < clock) }
+
+  // Data that changes together with the clock is a race, whatever the window is.
+  claim if data == clock { result.slack < 0 }
+
+  if data < clock or (data == clock and window.setup >= window.hold) {
+    Pair { clock, data, side: :setup, slack: clock - data - window.setup }
+  } else {
+    Pair { clock, data, side: :hold, slack: data - clock - window.hold }
+  }
+}
+
+// Pairs a data edge with the clock edge that leaves it the least slack. Slack grows with distance,
+// so that's the nearest one on one side or the other.
+fn tightest_pair(window: Window, clocks: [Time], data: Time) -> Pair {
+  proved require clocks.size > 0 and clocks.is_sorted()
+  claim result.data == data and clocks.has(result.clock)
+  claim result.slack == slack(window, result.clock, data)
+  claim every clock in clocks { result.slack <= slack(window, clock, data) }
+
+  next = clocks.partition_point(clock => clock < data)
+  if next == 0 { return measure(window, clocks[next], data) }
+  earlier = measure(window, clocks[next - 1], data)
+  if next == clocks.size { return earlier }
+  later = measure(window, clocks[next], data)
+  if earlier.slack < later.slack { earlier } else { later }
+}
+
+// Checks every data edge against every active clock edge. A violating data edge is listed once,
+// with the clock edge that it violates most.
+pub fn check(window: Window, clocks: [Time], changes: [Time]) -> Findings {
+  proved require clocks.is_sorted()
+
+  // The worst slack is the minimum over all pairs.
+  claim (result.worst_slack is none) == (clocks.size == 0 or changes.size == 0)
+  claim if result.worst_slack is some(worst) {
+    every clock in clocks {
+      every data in changes { worst <= slack(window, clock, data) }
+    }
+  }
+
+  claim if result.worst_slack is some(worst) {
+    any clock in clocks {
+      any data in changes { worst == slack(window, clock, data) }
+    }
+  }
+
+  // Every violating data edge is listed, and all that's listed is a violation.
+  claim every clock in clocks {
+    every data in changes {
+      if violates(window, clock, data) {
+        any pair in result.violations { pair.data == data }
+      }
+    }
+  }
+
+  claim every pair in result.violations {
+    clocks.has(pair.clock)
+      and changes.has(pair.data)
+      and violates(window, pair.clock, pair.data)
+      and pair.slack == slack(window, pair.clock, pair.data)
+  }
+
+  if clocks.is_empty() { return Findings { worst_slack: none, violations: [] } }
+  pairs = changes.map(data => tightest_pair(window, clocks, data))
+  Findings {
+    worst_slack: pairs.map(pair => pair.slack).min(),
+    violations: pairs.filter(pair => pair.slack < 0),
+  }
+}
