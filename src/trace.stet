@@ -1,0 +1,124 @@
+// Reads a simulator's trace as it arrives:
+//
+//     net clk          each net is declared before its edges
+//     1000 clk rise    an edge, with its time in picoseconds
+//     end 1            the number of edges, which shows that none was lost
+import streams
+import ./netlist { Direction }
+import ./timing { Time }
+
+// Keeps output that isn't a trace, and has no line breaks, from filling the memory.
+const max_line_bytes = 1 << 20
+
+pub table Flaw   | message: Str {
+  unrecognized   | "expected net NET, TIME NET rise|fall, or end COUNT"
+  too_long       | "the line is longer than 1 MiB"
+  bad_time       | "the time has to be whole picoseconds, from 0 to 10^18"
+  repeated_net   | "the net is already declared"
+  undeclared_net | "the net isn't declared"
+  backward       | "the edge is earlier than the net's last one"
+  lost_edge      | "the net's last edge went the same way, so one is missing"
+  wrong_count    | "the count isn't the number of edges"
+  after_end      | "there's more after the end line"
+}
+
+// Why a trace can't be used.
+pub type Problem = truncated | malformed(line_number: Int, flaw: Flaw)
+
+// The edges of one net. The two directions are kept apart, so that all the flip-flops on a clock
+// can search one list.
+pub type Wave {
+  pub readonly rises: List<Time> = [],
+  pub readonly falls: List<Time> = [],
+  latest: Direction? = none,
+}
+  claim @rises.is_sorted() and @falls.is_sorted()
+
+pub fn Wave.edges(self, direction: Direction) -> [Time] {
+  match direction {
+    :rise => @rises
+    :fall => @falls
+  }
+}
+
+fn Wave.add(edit self, time: Time, direction: Direction) {
+  if @latest == direction { fail Flaw.lost_edge }
+  if @rises.last() is some(rise) and time < rise { fail Flaw.backward }
+  if @falls.last() is some(fall) and time < fall { fail Flaw.backward }
+  match direction {
+    :rise => @rises.push(time)
+    :fall => @falls.push(time)
+  }
+
+  @latest = direction
+}
+
+// A complete trace. Only `Reader.finish` makes one.
+pub type Trace { pub readonly waves: Map<Text, Wave> }
+
+type Progress = reading | ended | rejected(Problem)
+
+pub type Reader {
+  lines: streams.LineReader,
+  waves: Map<Text, Wave> = Map(),
+  edge_count: Int = 0,
+  progress: Progress = :reading,
+}
+
+pub fn Reader.new() -> Reader {
+  Reader { lines: streams.LineReader.new_fail_fast(max_line_bytes) }
+}
+
+// Takes the next piece of the trace, which may stop in the middle of a line.
+pub fn Reader.feed(edit self, take chunk: List<u8>) { @read_lines(chunk, is_last: false) }
+
+// Returns true once no further input could make the trace usable.
+pub fn Reader.is_rejected(self) -> Bool { @progress is :rejected(_) }
+
+pub fn Reader.finish(take self) -> Trace fails Problem {
+  // Before the end line, an unfinished line was cut short, and isn't read. After it, it's a flaw.
+  if @progress is :ended { @read_lines([], is_last: true) }
+  match @progress {
+    :reading => fail Problem.truncated
+    :rejected(problem) => fail problem
+    :ended => Trace { waves: @waves }
+  }
+}
+
+fn Reader.read_lines(edit self, take chunk: List<u8>, is_last: Bool) {
+  while not @is_rejected() {
+    has_line = @lines.next_from_buffer(edit chunk, is_last) catch too_long {
+      @progress = :rejected(:malformed(too_long.number, :too_long))
+      return
+    }
+
+    if not has_line { return }
+    @read_line() catch flaw { @progress = :rejected(:malformed(@lines.number, flaw)) }
+  }
+}
+
+fn Reader.read_line(edit self) {
+  line = @lines.line().utf8() else fail Flaw.unrecognized
+  match line.words().list() {
+    [] => {}
+    _ if @progress is :ended => fail Flaw.after_end
+    ["net", net] => {
+      if @waves.has(net) { fail Flaw.repeated_net }
+      @waves[net] = Wave {}
+    }
+    ["end", count] => {
+      if count.to_int() != @edge_count { fail Flaw.wrong_count }
+      @progress = :ended
+    }
+    [digits, net, way] => {
+      direction = Direction.from_name(way) else fail Flaw.unrecognized
+      time = parse_time(digits) else fail Flaw.bad_time
+      edit wave = @waves.get(net) else fail Flaw.undeclared_net
+      wave.add(time, direction)
+      @edge_count += 1
+    }
+    else => fail Flaw.unrecognized
+  }
+}
+
+fn parse_time(digits: Str) -> Time? { Time.of(try digits.to_int()) }

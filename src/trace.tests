@@ -1,0 +1,62 @@
+const sample =
+  "net clk\nnet d\nnet idle\n0 clk rise\n5 clk fall\n3 d fall\n\n10 clk rise\r\nend 4\n"
+
+fn read_in_chunks(bytes: [u8], chunk_size: Int) -> Trace {
+  var reader = Reader.new()
+  for chunk in bytes.chunks(chunk_size) { reader.feed(copy chunk) }
+  reader.finish()
+}
+
+fn read_whole(bytes: [u8]) -> Trace { read_in_chunks(bytes, 65536) }
+
+test "a trace reads the same wherever its chunks end" {
+  waves = read_in_chunks(sample, each(1..=sample.size)).waves
+  expect waves.keys() == ["clk", "d", "idle"]
+  expect waves["clk"].rises == [0, 10] and waves["clk"].falls == [5]
+  expect waves["d"].rises.is_empty() and waves["d"].falls == [3]
+  expect waves["idle"] == Wave {}
+}
+
+test "a trace that's cut at any byte is truncated" {
+  expect read_whole(sample.bytes[..each(0..sample.size)]) fails Problem.truncated
+}
+
+test "a trace that lost any one edge is refused" {
+  lost = each("0 clk rise\n", "5 clk fall\n", "3 d fall\n", "10 clk rise\r\n")
+  expect read_whole(sample.replace("\n{lost}", "\n")) fails Problem.malformed(_, _)
+}
+
+test "a bad line is refused with its number, whatever follows it" {
+  (line, flaw) = each(
+    ("Segmentation fault", Flaw.unrecognized),
+    ("20 clk x", Flaw.unrecognized),
+    ("20 clk fall now", Flaw.unrecognized),
+    ("20.5 clk fall", Flaw.bad_time),
+    ("-1 clk fall", Flaw.bad_time),
+    ("1000000000000000001 clk fall", Flaw.bad_time),
+    ("net clk", Flaw.repeated_net),
+    ("20 d rise", Flaw.undeclared_net),
+    ("9 clk fall", Flaw.backward),
+    ("20 clk rise", Flaw.lost_edge),
+    ("end 2", Flaw.wrong_count),
+    ("end all", Flaw.wrong_count),
+  )
+  expect read_whole("net clk\n10 clk rise\n{line}\nend 1\n") fails Problem.malformed(3, found)
+    and found == flaw
+}
+
+test "nothing may follow the end line" {
+  rest = each("end 0\n", "net a\n", "unfinished")
+  expect read_whole("end 0\n{rest}") fails Problem.malformed(2, :after_end)
+}
+
+test "a line that isn't text is refused" {
+  expect read_whole(concat(["net ", [0xff], "\nend 0\n"])) fails Problem.malformed(1, :unrecognized)
+}
+
+test "an endless line is refused before it ends" {
+  var reader = Reader.new()
+  reader.feed(List.filled(max_line_bytes + 10, u8('x')))
+  expect reader.is_rejected()
+  expect reader.finish() fails Problem.malformed(1, :too_long)
+}
