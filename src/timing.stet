@@ -32,6 +32,45 @@ pub spec fn slack(window: Window, clock: Int, data: Int) -> Int {
   -max(window.setup, window.hold)
 }
 
+// No pair of edges has less slack than `worst`.
+pub spec fn is_lower_bound(worst: Int, window: Window, clocks: [Time], changes: [Time]) -> Bool {
+  every clock in clocks {
+    every data in changes { worst <= slack(window, clock, data) }
+  }
+}
+
+// Some pair of edges has just that slack.
+pub spec fn is_reached(worst: Int, window: Window, clocks: [Time], changes: [Time]) -> Bool {
+  any clock in clocks {
+    any data in changes { worst == slack(window, clock, data) }
+  }
+}
+
+// Every violating data edge is listed, and all that's listed is a violation.
+pub spec fn lists_violations(
+  listed: [Pair],
+  window: Window,
+  clocks: [Time],
+  changes: [Time],
+) -> Bool {
+  is_complete = every clock in clocks {
+    every data in changes {
+      if violates(window, clock, data) {
+        any pair in listed { pair.data == data }
+      }
+    }
+  }
+
+  is_sound = every pair in listed {
+    clocks.has(pair.clock)
+      and changes.has(pair.data)
+      and violates(window, pair.clock, pair.data)
+      and pair.slack == slack(window, pair.clock, pair.data)
+  }
+
+  is_complete and is_sound
+}
+
 fn measure(window: Window, clock: Time, data: Time) -> Pair {
   claim result.clock == clock and result.data == data
   claim result.slack == slack(window, clock, data)
@@ -69,35 +108,12 @@ fn tightest_pair(window: Window, clocks: [Time], data: Time) -> Pair {
 pub fn check(window: Window, clocks: [Time], changes: [Time]) -> Findings {
   proved require clocks.is_sorted()
 
-  // The worst slack is the minimum over all pairs.
   claim (result.worst_slack is none) == (clocks.size == 0 or changes.size == 0)
   claim if result.worst_slack is some(worst) {
-    every clock in clocks {
-      every data in changes { worst <= slack(window, clock, data) }
-    }
+    is_lower_bound(worst, window, clocks, changes) and is_reached(worst, window, clocks, changes)
   }
 
-  claim if result.worst_slack is some(worst) {
-    any clock in clocks {
-      any data in changes { worst == slack(window, clock, data) }
-    }
-  }
-
-  // Every violating data edge is listed, and all that's listed is a violation.
-  claim every clock in clocks {
-    every data in changes {
-      if violates(window, clock, data) {
-        any pair in result.violations { pair.data == data }
-      }
-    }
-  }
-
-  claim every pair in result.violations {
-    clocks.has(pair.clock)
-      and changes.has(pair.data)
-      and violates(window, pair.clock, pair.data)
-      and pair.slack == slack(window, pair.clock, pair.data)
-  }
+  claim lists_violations(result.violations, window, clocks, changes)
 
   if clocks.is_empty() { return Findings { worst_slack: none, violations: [] } }
   pairs = changes.map(data => tightest_pair(window, clocks, data))
