@@ -7,8 +7,14 @@ import ./trace { Problem, Trace }
 
 pub type Recording = complete(Trace) | unusable(Problem)
 
-// What came of one simulator. `is_output_whole` is false if some of its output may be unread.
-pub data Run { status: exec.ExitStatus, is_output_whole: Bool, recording: Recording }
+// What came of one simulator.
+pub data Run {
+  status: exec.ExitStatus,
+  // It's false if a process that was left behind may have had more to write.
+  is_output_whole: Bool,
+  recording: Recording,
+  last_message: Text = "",  // The last line of its standard error.
+}
 
 // Why a corner is unknown.
 pub type Doubt =

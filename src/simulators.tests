@@ -1,0 +1,65 @@
+import exec { FakeExec, FakeStreams, Script, Scripts }
+
+with Exec, Scripts = FakeExec.new(), Net = FakeStreams.new()
+
+// Sweeps corners 0, 1 and so on, whose simulators play these scripts, with a limit of an hour.
+fn sweep(scripts: [Script]) -> List<Run> {
+  var all = List<Corner>()
+  for index, script in scripts {
+    Exec.register("/bin/sim", script, ["--corner={index}"])
+    all.push(Corner { name: "{index}", process: "ff", voltage: "0.99", temperature: "-40" })
+  }
+
+  run_all("/bin/sim", "block.net", all, 1h)
+}
+
+// Writes a trace that has just this net, in two pieces with a pause between them.
+fn tracing(net: Str, pause: Duration) -> Script {
+  Script { steps: [:stdout("net {net}"), :sleep(pause), :stdout("\nend 0\n")] }
+}
+
+fn nets_of(run: Run) -> List<Text>? {
+  if run.recording is :complete(found) { found.waves.keys() } else { none }
+}
+
+test "the simulator is told the netlist and the corner" {
+  _ = sweep([Script {}])
+  expect Exec.calls.map(words => words.join(" "))
+    == ["/bin/sim --netlist=block.net --corner=0 --process=ff --voltage=0.99 --temperature=-40"]
+}
+
+test "the corners run at once, and each keeps its own trace" {
+  began = Clock.monotonic()
+  runs = sweep([tracing("a", 50m), tracing("b", 10m), tracing("c", 30m)])
+  expect 50m <= Clock.monotonic() - began < 51m
+  expect runs.map(nets_of) == [["a"], ["b"], ["c"]]
+  expect runs.all(run => run.status is :exited(0) and run.is_output_whole)
+}
+
+test "a simulator is ended at its time limit, even if it ignores SIGTERM" {
+  began = Clock.monotonic()
+  stuck = Script { ..tracing("a", 9h), ignores_signals: each(false, true) }
+  runs = sweep([stuck, tracing("b", 59m)])
+  expect 1h <= Clock.monotonic() - began < 1h + 3s
+  expect runs.map(run => run.status) == [:timed_out, :exited(0)]
+}
+
+test "a simulator is stopped at its first bad line, and the others go on" {
+  began = Clock.monotonic()
+  runs = sweep([Script { steps: [:stdout("Welcome!\n"), :sleep(50m)] }, tracing("b", 1m)])
+  expect Clock.monotonic() - began < 2m
+  expect runs[0].recording is :unusable(:malformed(1, :unrecognized))
+  expect nets_of(runs[1]) == ["b"]
+}
+
+test "a crash keeps its exit code and its last message" {
+  noise = "warning\n".repeat(500)
+  [run] = sweep([Script { code: 3, steps: [:stderr(noise), :stderr("no "), :stderr("license\n")] }])
+    else panic("one corner")
+  expect run.status is :exited(3) and run.last_message == "no license"
+}
+
+test "a simulator that can't start doesn't hold up the others" {
+  runs = sweep([Script { runnable: false }, tracing("b", 1m)])
+  expect runs.map(run => run.status) == [:not_runnable, :exited(0)]
+}
