@@ -108,7 +108,26 @@ spec fn is_right(outcome: Outcome, flops: [Flop], corner: Corner, trace: Trace) 
     and every at, flop in flops { lists_violations(findings[at], flop, corner, trace) }
 }
 
-pub fn judge(flops: [Flop], corner: Corner, run: Run) -> Outcome {
+// Judges each corner by the run at the same position.
+pub fn judge_all(flops: [Flop], corners: [Corner], runs: [Run]) -> List<Outcome> {
+  require runs.size == corners.size, every corner in corners { corner.covers(flops) }
+  claim result.size == corners.size
+  claim every at, corner in corners { identical(result[at], judge(flops, corner, runs[at])) }
+
+  // A block is never signed off with a corner that wasn't simulated to the end, or that misses
+  // timing.
+  claim if overall(result) is :pass {
+    every at, corner in corners {
+      ended_well(runs[at])
+        and runs[at].recording is :complete(trace)
+        and every flop in flops { has_nets(trace, flop) and meets_timing(flop, corner, trace) }
+    }
+  }
+
+  List.filled_by(corners.size, at => judge(flops, corners[at], runs[at]))
+}
+
+fn judge(flops: [Flop], corner: Corner, run: Run) -> Outcome {
   require corner.covers(flops)
   claim if ended_well(run) and run.recording is :complete(trace) and can_check(flops, trace) {
     is_right(result, flops, corner, trace)
