@@ -113,3 +113,132 @@ test "a pass that nobody could read doesn't exit with 0" {
     expect process.wait_for_exit(1m) == 4
   })
 }
+
+// A recorded wait doesn't say which child it was for, so the two always end differently.
+test "the verdict is printed only after every simulator has exited" {
+  (early_code, late_code) = each((0, 5), (5, 0))
+  is_late_killed = each(false, true)
+  early = Script { ..writing(trace_with_change_at(each(900, 999))), code: early_code }
+
+  // This one has written its whole trace long before it exits, or is killed at its limit.
+  late = Script {
+    code: late_code,
+    steps: [:stdout(trace_with_change_at(900)), :sleep(if is_late_killed { 2h } else { 30m })],
+    ignores_signals: true,
+  }
+
+  with_tool(() => {
+    if each(true, false) { script_corners(early, late) } else { script_corners(late, early) }
+    expect run_command(sweep_command).stdout.contains("overall: ")
+    expect Stdout.write_unbuffered called
+    expect before Stdout.write_unbuffered(_, _) {
+      any Exec.wait(_) returned status { status == :exited(early_code) }
+    }
+
+    expect before Stdout.write_unbuffered(_, _) {
+      any Exec.wait(_) returned status {
+        status == if is_late_killed { :killed(9) } else { :exited(late_code) }
+      }
+    }
+  })
+}
+
+test "whatever fails, a corner with a violation at the end of its trace never passes" {
+  with_tool(() => {
+    start = "net clk\nnet d\n500 d fall\n1000 clk rise\n"
+    slow = Script { steps: [:stdout(start), :sleep(1s), :stdout("1001 d rise\nend 3\n")] }
+    script_corners(slow, writing(trace_with_change_at(900)))
+    result = simulate(() => run_command(sweep_command))
+    expect result.exit_code != 0
+    expect not result.stdout.contains("slow: pass") and not result.stdout.contains("overall: pass")
+  })
+}
+
+// The generated times are small, so that edges often tie and windows often overlap.
+type Gap = Int where 0 <= it <= 6
+type Width = Int where -2 <= it <= 6
+
+table Net {
+  clk
+  a
+  b
+}
+
+data Toggle { gap: Gap, net: Net }
+data ModelFlop { clock: Net, data: Net, is_rising: Bool }
+data ModelEdge { time: Int, net: Net, is_rising: Bool }
+data ModelWindow { setup: Width, hold: Width } where setup + hold > 0
+
+// Every pair of an active clock edge and a data edge, as the data edge's time and the slack.
+fn model_slacks(edges: [ModelEdge], flop: ModelFlop, window: ModelWindow) -> List<(Int, Int)> {
+  var slacks = List<(Int, Int)>()
+  for change in edges.filter(edge => edge.net == flop.data) {
+    for tick in edges.filter(edge => edge.net == flop.clock and edge.is_rising == flop.is_rising) {
+      if change.time <= tick.time {
+        slacks.push((change.time, tick.time - change.time - window.setup))
+      }
+
+      if change.time >= tick.time {
+        slacks.push((change.time, change.time - tick.time - window.hold))
+      }
+    }
+  }
+
+  slacks
+}
+
+fn direction_word(is_rising: Bool) -> Str {
+  if is_rising { "rise" } else { "fall" }
+}
+
+test "the report agrees with a check of every pair of edges" (
+  toggles: List<Toggle>,
+  flops: [ModelFlop; 2],
+  window: ModelWindow,
+) {
+  var edges = List<ModelEdge>(), now = 0, text = "net clk\nnet a\nnet b\n"
+  for toggle in toggles {
+    now += toggle.gap
+    is_rising = edges.count(edge => edge.net == toggle.net) % 2 == 0
+    edges.push(ModelEdge { time: now, net: toggle.net, is_rising })
+    text.add("{now} {toggle.net.name} {direction_word(is_rising)}\n")
+  }
+
+  with_tool(() => {
+    var block = ""
+    for at, flop in flops {
+      block.add(
+        "flop f{at} DFF {direction_word(flop.is_rising)} {flop.clock.name} {flop.data.name} q\n"
+      )
+    }
+
+    write_file("block.net", block)
+    write_file("corners.txt", "corner c tt 1 25\nwindow DFF {window.setup} {window.hold}\n")
+    Exec.register("/bin/sim", writing("{text}end {edges.size}\n"))
+    result = run_command(sweep_command)
+    lines = result.stdout.lines()
+
+    slacks = flops.map(flop => model_slacks(edges, flop, window))
+    if slacks.flat_map(pairs => pairs.map(pair => pair.1)).min() is some(worst) {
+      expect lines[0]
+        == "corner c: {if worst < 0 { "fail" } else { "pass" }}, worst slack {worst} ps"
+      expect result.exit_code == if worst < 0 { 1 } else { 0 }
+    } else {
+      expect result.exit_code == 3
+    }
+
+    for at, flop in flops {
+      var expected = List<Text>()
+      for edge in edges.filter(edge => edge.net == flop.data) {
+        least = slacks[at].filter(pair => pair.0 == edge.time).map(pair => pair.1).min()
+        if least is some(slack) and slack < 0 {
+          expected.push("{slack} ps, {flop.data.name} changes at {edge.time} ps")
+        }
+      }
+
+      listed = lines.filter(line => line.starts_with("  f{at}: ") and line.contains(" slack "))
+      expect listed.size == expected.size
+      for index, line in listed { expect line.contains(" slack {expected[index]}") }
+    }
+  })
+}
