@@ -60,3 +60,7 @@ test "an endless line is refused before it ends" {
   expect reader.is_rejected()
   expect reader.finish() fails Problem.malformed(1, :too_long)
 }
+
+test "an edge may not come before the net's last fall" {
+  expect read_whole("net d\n10 d fall\n9 d rise\nend 2\n") fails Problem.malformed(3, :backward)
+}
