@@ -21,3 +21,20 @@
 4. A corner that crashed, timed out or left a truncated trace is unknown, and never passes.
 5. The overall verdict is pass only if every corner passed.
 6. All corners run at once, and the verdict comes only after every simulator has exited.
+
+## Other rules
+- A data edge at the very time of an active clock edge is always a violation, of the longer side of
+  the window.
+- A setup or hold time may be negative, but their sum has to be more than 0. A negative one adds
+  slack on its own side of the clock edge, and doesn't excuse an edge on the other side.
+- A violating data edge is listed once for each flip-flop, with the clock edge that it violates
+  most. Corners and flip-flops are listed in their files' order, and violations by time.
+- Only edges in the trace are checked, so a simulation should run past its last hold window.
+- An unknown corner shows no slack and no violations, even if part of its trace had some. It shows
+  the reason, and the last line of its simulator's standard error.
+- A mistake in either file stops the sweep before any simulator starts. That includes a repeated
+  name, a missing window, and a file with no flip-flops or no corners.
+- A simulator is stopped at its time limit, or at the first line that isn't part of a valid trace or
+  is over 1 MiB. It gets SIGTERM, and SIGKILL 2 s later. Blank lines in a trace are skipped.
+- A process that a simulator leaves running is killed, and the corner is unknown.
+- An interrupted sweep kills its simulators, and prints no verdict.
