@@ -24,11 +24,12 @@
 
 ## Other rules
 - A data edge at the very time of an active clock edge is always a violation, of the longer side of
-  the window.
+  the window, or of setup if the two are as long.
 - A setup or hold time may be negative, but their sum has to be more than 0. A negative one adds
   slack on its own side of the clock edge, and doesn't excuse an edge on the other side.
 - A violating data edge is listed once for each flip-flop, with the clock edge that it violates
-  most. Corners and flip-flops are listed in their files' order, and violations by time.
+  most. If it violates two equally, that's the later one.
+- Corners and flip-flops are listed in their files' order, and violations by time.
 - Only edges in the trace are checked, so a simulation should run past its last hold window.
 - An unknown corner shows no slack and no violations, even if part of its trace had some. It shows
   the reason, and the last line of its simulator's standard error.

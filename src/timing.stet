@@ -46,7 +46,30 @@ pub spec fn is_reached(worst: Int, window: Window, clocks: [Time], changes: [Tim
   }
 }
 
-// Every violating data edge is listed, and all that's listed is a violation.
+// The pair has the clock edge that leaves its data edge the least slack, or the later of two that
+// leave the same.
+spec fn is_tightest(pair: Pair, window: Window, clocks: [Time]) -> Bool {
+  every clock in clocks {
+    if clock > pair.clock {
+      pair.slack < slack(window, clock, pair.data)
+    } else {
+      pair.slack <= slack(window, clock, pair.data)
+    }
+  }
+}
+
+// A data edge at the very time of the clock edge is on the longer side, or else on the setup side.
+spec fn has_right_side(pair: Pair, window: Window) -> Bool {
+  (pair.side is :setup)
+    == if pair.data == pair.clock { window.setup >= window.hold } else { pair.data < pair.clock }
+}
+
+spec fn violates_any(window: Window, clocks: [Time], data: Int) -> Bool {
+  any clock in clocks { violates(window, clock, data) }
+}
+
+// Every violating data edge is listed once, with the clock edge that it violates most, and all
+// that's listed is a violation.
 pub spec fn lists_violations(
   listed: [Pair],
   window: Window,
@@ -66,16 +89,22 @@ pub spec fn lists_violations(
       and changes.has(pair.data)
       and violates(window, pair.clock, pair.data)
       and pair.slack == slack(window, pair.clock, pair.data)
+      and is_tightest(pair, window, clocks)
+      and has_right_side(pair, window)
   }
 
-  is_complete and is_sound
+  // Both edges of a glitch may have the same time, and then each is listed.
+  is_once_each =
+    listed.map(pair => pair.data) == changes.filter(data => violates_any(window, clocks, data))
+
+  is_complete and is_sound and is_once_each
 }
 
 fn measure(window: Window, clock: Time, data: Time) -> Pair {
   claim result.clock == clock and result.data == data
   claim result.slack == slack(window, clock, data)
   claim (result.slack < 0) == violates(window, clock, data)
-  claim if data != clock { (result.side is :setup) == (data < clock) }
+  claim has_right_side(result, window)
 
   // Data that changes together with the clock is a race, whatever the window is.
   claim if data == clock { result.slack < 0 }
@@ -93,7 +122,7 @@ fn tightest_pair(window: Window, clocks: [Time], data: Time) -> Pair {
   proved require clocks.size > 0 and clocks.is_sorted()
   claim result.data == data and clocks.has(result.clock)
   claim result.slack == slack(window, result.clock, data)
-  claim every clock in clocks { result.slack <= slack(window, clock, data) }
+  claim is_tightest(result, window, clocks) and has_right_side(result, window)
 
   next = clocks.partition_point(clock => clock < data)
   if next == 0 { return measure(window, clocks[next], data) }
@@ -117,8 +146,33 @@ pub fn check(window: Window, clocks: [Time], changes: [Time]) -> Findings {
 
   if clocks.is_empty() { return Findings { worst_slack: none, violations: [] } }
   pairs = changes.map(data => tightest_pair(window, clocks, data))
+  proof negative_pairs_are_the_violations(pairs, window, clocks, changes)
   Findings {
     worst_slack: pairs.map(pair => pair.slack).min(),
     violations: pairs.filter(pair => pair.slack < 0),
+  }
+}
+
+proof fn negative_pairs_are_the_violations(
+  pairs: [Pair],
+  window: Window,
+  clocks: [Time],
+  changes: [Time],
+) {
+  require pairs.size == changes.size
+  require every at, pair in pairs {
+    pair.data == changes[at] and (pair.slack < 0) == violates_any(window, clocks, pair.data)
+  }
+
+  claim pairs.filter(pair => pair.slack < 0).map(pair => pair.data)
+    == changes.filter(data => violates_any(window, clocks, data))
+
+  if pairs.size > 0 {
+    negative_pairs_are_the_violations(
+      pairs[..pairs.size - 1],
+      window,
+      clocks,
+      changes[..pairs.size - 1],
+    )
   }
 }

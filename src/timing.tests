@@ -20,6 +20,21 @@ test "an edge together with the clock violates the longer side" {
     == [Pair { clock: 7, data: 7, side: :hold, slack: -5 }]
 }
 
+test "an edge together with the clock violates setup if the sides are as long" {
+  expect check(Window { setup: 5, hold: 5 }, [7], [7]).violations
+    == [Pair { clock: 7, data: 7, side: :setup, slack: -5 }]
+}
+
+test "of two clock edges that are violated equally, the later is named" {
+  expect check(usual, [1000, 1060], [1015]).violations
+    == [Pair { clock: 1060, data: 1015, side: :setup, slack: -5 }]
+}
+
+test "both edges of a glitch are listed" {
+  pair = Pair { clock: 1000, data: 990, side: :setup, slack: -40 }
+  expect check(usual, [1000], [990, 990]).violations == [pair, pair]
+}
+
 test "the nearest clock edge need not be the tightest" {
   expect check(usual, [1000, 1070], [1025]).violations
     == [Pair { clock: 1070, data: 1025, side: :setup, slack: -5 }]
