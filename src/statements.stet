@@ -5,12 +5,24 @@ pub data Statement { line_number: Int, words: List<Text> }
 // A mistake in a file. It has no line number if it's about the whole file.
 pub data Mistake { line_number: Int? = none, message: Text }
 
+spec fn words_before_comment(line: [u8]) -> List<List<u8>> { line.cut('#').0.word_list() }
+
+// The words of each line that has any outside a comment.
+pub spec fn worded_lines(lines: [Str]) -> List<List<List<u8>>> {
+  lines.map(line => words_before_comment(line)).filter(words => words.size > 0)
+}
+
 // Leaves out blank lines and comments, which start with #.
 pub fn split(text: Str) -> List<Statement> {
+  claim result.map(statement => statement.words) == worded_lines(text.lines())
+
   var statements = List<Statement>()
   for index, line in text.lines() {
+    invariant statements.map(statement => statement.words) == worded_lines(text.lines()[..index])
+
     (code, _) = line.cut('#')
     words = code.words().map(word => "{word}")
+    prove words == words_before_comment(line)
     if not words.is_empty() { statements.push(Statement { line_number: index + 1, words }) }
   }
 
