@@ -14,13 +14,54 @@ pub data Corner {
 
 pub fn Corner.covers(self, flops: [Flop]) -> Bool { flops.all(flop => @windows.has(flop.cell)) }
 
+spec fn corner_count(lines: [List<List<u8>>]) -> Int {
+  lines.count(words => words.first() == "corner")
+}
+
+// The corner has what a line with these words says of it.
+spec fn is_described(corner: Corner, words: [List<u8>]) -> Bool {
+  match words {
+    ["corner", name, process, voltage, temperature] => corner.name == name
+      and corner.process == process
+      and corner.voltage == voltage
+      and corner.temperature == temperature
+    ["window", cell, setup, hold] => any name, window in corner.windows {
+      name == cell and parsed_int(setup) == window.setup and parsed_int(hold) == window.hold
+    }
+    else => false
+  }
+}
+
+// There's a corner for each `corner` line, in the same order, with the windows that follow that
+// line and no others.
+pub spec fn are_read_from(corners: [Corner], lines: [List<List<u8>>]) -> Bool {
+  has_every_line = every at, words in lines {
+    corners.get(corner_count(lines[..at + 1]) - 1) is some(corner) and is_described(corner, words)
+  }
+
+  has_no_other_window = every index, corner in corners {
+    every cell, _ in corner.windows {
+      any at, words in lines {
+        corner_count(lines[..at + 1]) - 1 == index
+          and words.first() == "window"
+          and words.get(1) == cell
+      }
+    }
+  }
+
+  corners.size == corner_count(lines) and has_every_line and has_no_other_window
+}
+
 pub fn parse(text: Str, flops: [Flop]) -> List<Corner> {
+  claim if succeeds { are_read_from(result, statements.worded_lines(text.lines())) }
   claim if succeeds {
     result.size > 0 and every corner in result { corner.covers(flops) }
   }
 
   var corners = List<Corner>()
-  for statement in statements.split(text) {
+  for at, statement in statements.split(text) {
+    invariant are_read_from(corners, statements.worded_lines(text.lines())[..at])
+
     match statement.words {
       ["corner", name, process, voltage, temperature] => {
         if corners.any(corner => corner.name == name) {
