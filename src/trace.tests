@@ -38,7 +38,9 @@ test "a bad line is refused with its number, whatever follows it" {
     ("20 d rise", Flaw.undeclared_net),
     ("9 clk fall", Flaw.backward),
     ("20 clk rise", Flaw.lost_edge),
+    ("end 0", Flaw.wrong_count),
     ("end 2", Flaw.wrong_count),
+    ("end -1", Flaw.wrong_count),
     ("end all", Flaw.wrong_count),
   )
   expect read_whole("net clk\n10 clk rise\n{line}\nend 1\n") fails Problem.malformed(3, found)
