@@ -36,6 +36,7 @@
 - A mistake in either file stops the sweep before any simulator starts. That includes a repeated
   name, a missing window, and a file with no flip-flops or no corners.
 - A simulator is stopped at its time limit, or at the first line that isn't part of a valid trace or
-  is over 1 MiB. It gets SIGTERM, and SIGKILL 2 s later. Blank lines in a trace are skipped.
+  is over 1 MiB with its line break. It gets SIGTERM, and SIGKILL 2 s later.
+- Blank lines in a trace are skipped.
 - A process that a simulator leaves running is killed, and the corner is unknown.
 - An interrupted sweep kills its simulators, and prints no verdict.
