@@ -1,5 +1,3 @@
-import ./timing { Findings }
-
 test "violations are listed by flip-flop, and then by time" {
   flops = netlist.parse("flop a DFF rise clk da qa\nflop b DFF fall clk db qb")
   violations: List<Pair> = [
@@ -17,6 +15,19 @@ test "violations are listed by flip-flop, and then by time" {
       b: hold slack -10 ps, db changes at 1510 ps, clk falls at 1500 ps
 
     """
+}
+
+test "a slow corner of 10,000 cycles has a line for each" {
+  flops = netlist.parse("flop r DFF rise clk d q")
+  violations = List.filled_by(10_000, cycle => {
+    Pair { clock: cycle * 1000 + 1000, data: cycle * 1000 + 990, side: :setup, slack: -5 }
+  })
+
+  report = corner("slow", flops, :checked(-5, [Findings { worst_slack: -5, violations }]), "")
+  lines = report.lines()
+  expect lines.size == 10_001
+  expect lines[10_000]
+    == "  r: setup slack -5 ps, d changes at 9999990 ps, clk rises at 10000000 ps"
 }
 
 test "an unknown corner says why" {
