@@ -2,10 +2,10 @@
 import cli
 import io
 import system
-import ./corners
-import ./netlist
+import ./corners { Corner }
+import ./netlist { Flop }
 import ./report
-import ./signoff { Verdict }
+import ./signoff { Outcome, Run, Verdict }
 import ./simulators
 import ./statements { Mistake }
 
@@ -40,7 +40,63 @@ fn load<T: Owned>(file: cli.File, parse: fn(Str) -> T fails Mistake) -> T {
   }
 }
 
+spec fn corners_text(
+  flops: [Flop],
+  all_corners: [Corner],
+  runs: [Run],
+  outcomes: [Outcome],
+  count: Int,
+) -> [u8] {
+  range_list(0, count).flat_map(at => {
+    if all_corners.get(at) is some(corner)
+        and runs.get(at) is some(run)
+        and outcomes.get(at) is some(outcome) {
+      report.corner_text(corner.name, flops, outcome, run.last_message)
+    } else {
+      []
+    }
+  })
+}
+
+// These are the flip-flops and the corners that the two files list.
+spec fn are_the_inputs(options: Options, flops: [Flop], all_corners: [Corner]) -> Bool {
+  (any io.read_text(path) returned text {
+    path == options.netlist.path()
+      and netlist.are_read_from(flops, statements.worded_lines(text.lines()))
+  })
+    and any io.read_text(path) returned text {
+      path == options.corners.path()
+        and corners.are_read_from(all_corners, statements.worded_lines(text.lines()))
+    }
+}
+
+// These are the runs of those corners, with the simulator and the time limit that were asked for.
+spec fn are_the_runs(options: Options, all_corners: [Corner], runs: [Run]) -> Bool {
+  any simulators.run_all(simulator, path, simulated, timeout) returned ended {
+    simulator == options.simulator.setting()
+      and path == options.netlist.path()
+      and timeout == options.timeout
+      and identical(simulated, all_corners)
+      and identical(ended, runs)
+  }
+}
+
+// This is the verdict on those runs, and all that was printed is their whole report, which ends
+// with it.
+spec fn has_reported(options: Options, verdict: Verdict) -> Bool {
+  any signoff.judge_all(flops, all_corners, runs) returned outcomes {
+    are_the_inputs(options, flops, all_corners)
+      and are_the_runs(options, all_corners, runs)
+      and verdict == signoff.overall(outcomes)
+      and io.printed()
+        == corners_text(flops, all_corners, runs, outcomes, all_corners.size)
+          + report.overall_text(verdict, outcomes)
+  }
+}
+
 fn sweep(options: Options) -> Verdict {
+  claim if succeeds { has_reported(options, result) }
+
   flops = load(options.netlist, netlist.parse)
   all_corners = load(options.corners, text => corners.parse(text, flops))
   runs = simulators.run_all(
@@ -52,12 +108,24 @@ fn sweep(options: Options) -> Verdict {
 
   // Checking waits until now, so that it doesn't use up a running simulator's time.
   outcomes = signoff.judge_all(flops, all_corners, runs)
+  print_report(flops, all_corners, runs, outcomes)
+  signoff.overall(outcomes)
+}
+
+fn print_report(flops: [Flop], all_corners: [Corner], runs: [Run], outcomes: [Outcome]) {
+  claim if succeeds {
+    io.printed()
+      == corners_text(flops, all_corners, runs, outcomes, all_corners.size)
+        + report.overall_text(signoff.overall(outcomes), outcomes)
+  }
+
   for at, corner in all_corners {
+    invariant io.printed() == corners_text(flops, all_corners, runs, outcomes, at)
+
     print(report.corner(corner.name, flops, outcomes[at], runs[at].last_message))
   }
 
   print(report.overall(outcomes))
-  signoff.overall(outcomes)
 }
 
 fn print(text: Str) {
@@ -65,6 +133,34 @@ fn print(text: Str) {
 }
 
 fn main() -> u8 {
+  // The exit code is that of the verdict that was printed. Without a whole report, it's no
+  // verdict's.
+  claim cli.read<Options> failed _ or any cli.read<Options>(_) returned options {
+    match result {
+      0 => has_reported(options, :pass)
+      1 => has_reported(options, :fail)
+      3 => has_reported(options, :unknown)
+      2 => simulators.run_all never called and print never called
+      4 => print failed _
+      else => false
+    }
+  }
+
+  // A build that trusts an exit code of 0 never ships a block that was left unchecked or misses
+  // timing.
+  claim cli.read<Options> failed _ or any cli.read<Options>(_) returned options {
+    if result == 0 {
+      any signoff.judge_all(flops, all_corners, runs) returned _ {
+        are_the_inputs(options, flops, all_corners)
+          and are_the_runs(options, all_corners, runs)
+          and signoff.is_safe(flops, all_corners, runs)
+      }
+    }
+  }
+
+  // Nothing is printed while a simulator runs.
+  claim before print(_) { simulators.run_all returned _ }
+
   options = cli.read<Options>("corner-sweep") catch e { return cli.report(e) }
   verdict = sweep(options) catch failure {
     (code, message) = match failure {

@@ -90,6 +90,47 @@ test "a corner that crashed, timed out or was cut short is unknown" {
   })
 }
 
+// Sweeps a corner for each verdict, and expects the whole report and the exit code.
+fn expect_sweep(verdicts: [Verdict], overall: Str, exit_code: Int) {
+  with_tool(() => {
+    var list = "", stdout = ""
+    for at, verdict in verdicts {
+      (script, lines) = match verdict {
+        :pass => (writing(trace_with_change_at(900)), "pass, worst slack 40 ps")
+        :fail => (
+          writing(trace_with_change_at(950)),
+          "fail, worst slack -10 ps\n  r: setup slack -10 ps, d changes at 950 ps, clk rises at 1000 ps",
+        )
+        :unknown => (Script { code: 9 }, "unknown, the simulator exited with code 9")
+      }
+
+      list.add("corner c{at} tt 0.9 25\nwindow DFF 60 25\n")
+      Exec.register("/bin/sim", script, ["--corner=c{at}"])
+      stdout.add("corner c{at}: {lines}\n")
+    }
+
+    write_file("corners.txt", list)
+    expect run_command(sweep_command)
+      == CommandResult { exit_code, stdout: "{stdout}overall: {overall}\n" }
+  })
+}
+
+test "any one of many corners can stop a pass" {
+  var verdicts = List.filled(9, Verdict.pass)
+  at = each(0..9)
+  verdicts[at] = each(Verdict.all)
+  match verdicts[at] {
+    :pass => expect_sweep(verdicts, "pass (9 pass, 0 fail, 0 unknown)", 0)
+    :fail => expect_sweep(verdicts, "fail (8 pass, 1 fail, 0 unknown)", 1)
+    :unknown => expect_sweep(verdicts, "unknown (8 pass, 0 fail, 1 unknown)", 3)
+  }
+}
+
+test "a failing corner beside an unknown one exits as a failure" {
+  expect_sweep([:fail, :unknown], "fail (0 pass, 1 fail, 1 unknown)", 1)
+  expect_sweep([:unknown, :pass, :fail], "fail (1 pass, 1 fail, 1 unknown)", 1)
+}
+
 test "bad input is refused before any simulator starts" {
   (arguments, message) = each(
     ("missing corners.txt", "missing: no such file or folder"),

@@ -36,6 +36,8 @@ spec fn flops_text(flops: [Flop], findings: [Findings], count: Int) -> [u8] {
 
 // All that's printed for a corner.
 pub spec fn corner_text(name: Str, flops: [Flop], outcome: Outcome, last_message: Str) -> [u8] {
+  opaque
+
   match outcome {
     :checked(worst, findings) => line_text(
       "corner {name}: {if worst < 0 { "fail" } else { "pass" }}, worst slack {worst} ps"

@@ -108,6 +108,16 @@ spec fn is_right(outcome: Outcome, flops: [Flop], corner: Corner, trace: Trace) 
     and every at, flop in flops { lists_violations(findings[at], flop, corner, trace) }
 }
 
+// Every corner was simulated to the end, and has no data edge inside any flip-flop's window.
+pub spec fn is_safe(flops: [Flop], corners: [Corner], runs: [Run]) -> Bool {
+  every at, corner in corners {
+    runs.get(at) is some(run)
+      and ended_well(run)
+      and run.recording is :complete(trace)
+      and every flop in flops { has_nets(trace, flop) and meets_timing(flop, corner, trace) }
+  }
+}
+
 // Judges each corner by the run at the same position.
 pub fn judge_all(flops: [Flop], corners: [Corner], runs: [Run]) -> List<Outcome> {
   require runs.size == corners.size, every corner in corners { corner.covers(flops) }
@@ -116,13 +126,7 @@ pub fn judge_all(flops: [Flop], corners: [Corner], runs: [Run]) -> List<Outcome>
 
   // A block is never signed off with a corner that wasn't simulated to the end, or that misses
   // timing.
-  claim if overall(result) is :pass {
-    every at, corner in corners {
-      ended_well(runs[at])
-        and runs[at].recording is :complete(trace)
-        and every flop in flops { has_nets(trace, flop) and meets_timing(flop, corner, trace) }
-    }
-  }
+  claim if overall(result) is :pass { is_safe(flops, corners, runs) }
 
   List.filled_by(corners.size, at => judge(flops, corners[at], runs[at]))
 }
