@@ -131,6 +131,18 @@ test "a failing corner beside an unknown one exits as a failure" {
   expect_sweep([:unknown, :pass, :fail], "fail (1 pass, 1 fail, 1 unknown)", 1)
 }
 
+test "the time limit is an hour unless it's set" {
+  clean = trace_with_change_at(900)
+  with_tool(() => {
+    script_corners(
+      Script { steps: [:sleep(1h + 1s), :stdout(clean)] },
+      Script { steps: [:sleep(1h - 1s), :stdout(clean)] },
+    )
+    expect run_command(sweep_command).stdout.lines().first_items(2)
+      == ["corner slow: unknown, the simulator timed out", "corner fast: pass, worst slack 70 ps"]
+  })
+}
+
 test "bad input is refused before any simulator starts" {
   (arguments, message) = each(
     ("missing corners.txt", "missing: no such file or folder"),

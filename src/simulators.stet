@@ -16,6 +16,15 @@ const kept_error_bytes = 1000
 // What's known so far of one corner's simulator.
 type Job { reader: trace.Reader, errors: List<u8> = [], result: exec.RunResult? = none }
 
+spec fn has_exited(at: Int, status: exec.ExitStatus, is_output_whole: Bool) -> Bool {
+  any Children<Int>.next(_) returned event {
+    event is some(:exited(index, ended))
+      and index == at
+      and ended.status == status
+      and ended.complete == is_output_whole
+  }
+}
+
 // Returns a Run for each corner, in the same order, once every simulator has exited.
 pub fn run_all(
   simulator: Setting,
@@ -25,6 +34,13 @@ pub fn run_all(
 ) -> List<Run> {
   claim result.size == corners.size
 
+  // Each run has the status of its own simulator, which has exited.
+  claim every at, run in result { has_exited(at, run.status, run.is_output_whole) }
+
+  // It waits for none until it has started them all, and gives each the same time limit.
+  claim before Children<Int>.wait(_) { Children<Int>.add.calls.size == corners.size }
+  claim before Children<Int>.add(_, _, _, limit, _) { limit == timeout }
+
   var running = Children<Int>.new(max_queued_bytes: 0)
   starts = tasks.map(corners, corner => start(simulator, netlist, corner))
   for index, started in take starts {
@@ -33,8 +49,16 @@ pub fn run_all(
 
   var jobs = List.filled_by(corners.size, _ => Job { reader: trace.Reader.new() })
   while not running.is_empty() {
+    invariant every at, job in jobs {
+      if job.result is some(ended) { has_exited(at, ended.status, ended.complete) }
+    }
+
     running.wait()
     while running.next() is some(event) {
+      invariant every at, job in jobs {
+        if job.result is some(ended) { has_exited(at, ended.status, ended.complete) }
+      }
+
       match take event {
         :output(index, chunk) => {
           edit reader = jobs[index].reader

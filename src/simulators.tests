@@ -63,3 +63,57 @@ test "a simulator that can't start doesn't hold up the others" {
   runs = sweep([Script { runnable: false }, tracing("b", 1m)])
   expect runs.map(run => run.status) == [:not_runnable, :exited(0)]
 }
+
+test "each simulator is told its own corner" {
+  Exec.register("/bin/sim", Script {})
+  all = [
+    Corner { name: "slow", process: "ss", voltage: "0.81", temperature: "125" },
+    Corner { name: "-x;$y", process: "ff", voltage: "0.99", temperature: "-40" },
+  ]
+  _ = run_all("/bin/sim", "my block.net", all, 1h)
+  expect Exec.calls.map(words => words.join("|")).sorted() == [
+    "/bin/sim|--netlist=my block.net|--corner=-x;$y|--process=ff|--voltage=0.99|--temperature=-40",
+    "/bin/sim|--netlist=my block.net|--corner=slow|--process=ss|--voltage=0.81|--temperature=125",
+  ]
+}
+
+type Minutes = Int where 0 <= it <= 3
+data Behavior { pause: Minutes, code: u8, is_cut_short: Bool, is_stuck: Bool }
+type Behaviors = List<Behavior> where 1 <= it.size <= 12
+
+test "however their output interleaves, no corner gets any of another's run" (all: Behaviors) {
+  scripts = List.filled_by(all.size, at => {
+    Behavior { pause, code, is_cut_short, is_stuck } = all[at]
+    Script {
+      code,
+      steps: [
+        :stdout("net n"),
+        :stderr("message "),
+        :sleep(1m * pause),
+        :stderr("{at}\n"),
+        :stdout(if is_cut_short { "{at}\nend 0" } else { "{at}\nend 0\n" }),
+        :sleep(if is_stuck { 2h } else { 0s }),
+      ],
+    }
+  })
+
+  runs = simulate(only: [], () => sweep(scripts))
+  for at, behavior in all {
+    expect runs[at].status == if behavior.is_stuck { :timed_out } else { :exited(behavior.code) }
+    expect runs[at].last_message == "message {at}"
+    if behavior.is_cut_short {
+      expect runs[at].recording is :unusable(:truncated)
+    } else {
+      expect nets_of(runs[at]) == ["n{at}"]
+    }
+  }
+}
+
+test "a simulator that's stopped gets SIGTERM, and SIGKILL 2 s later" {
+  (script, stopped_at) =
+    each((tracing("a", 9h), 1h), (Script { steps: [:stdout("Welcome!\n"), :sleep(9h)] }, 0s))
+  (ignores_signals, delay) = each((false, 0s), (true, 2s))
+  began = Clock.monotonic()
+  _ = sweep([Script { ..script, ignores_signals }])
+  expect stopped_at + delay <= Clock.monotonic() - began < stopped_at + delay + 100ms
+}
