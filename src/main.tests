@@ -218,80 +218,124 @@ table Net {
 }
 
 data Toggle { gap: Gap, net: Net }
-data ModelFlop { clock: Net, data: Net, is_rising: Bool }
+type Cell = small | large
+
+data ModelFlop { cell: Cell, clock: Net, data: Net, is_rising: Bool }
 data ModelEdge { time: Int, net: Net, is_rising: Bool }
 data ModelWindow { setup: Width, hold: Width } where setup + hold > 0
-
-// Every pair of an active clock edge and a data edge, as the data edge's time and the slack.
-fn model_slacks(edges: [ModelEdge], flop: ModelFlop, window: ModelWindow) -> List<(Int, Int)> {
-  var slacks = List<(Int, Int)>()
-  for change in edges.filter(edge => edge.net == flop.data) {
-    for tick in edges.filter(edge => edge.net == flop.clock and edge.is_rising == flop.is_rising) {
-      if change.time <= tick.time {
-        slacks.push((change.time, tick.time - change.time - window.setup))
-      }
-
-      if change.time >= tick.time {
-        slacks.push((change.time, change.time - tick.time - window.hold))
-      }
-    }
-  }
-
-  slacks
-}
+data ModelCorner { toggles: List<Toggle>, windows: [ModelWindow; 2] }
+data ModelPair { clock: Int, side: Text, slack: Int }
 
 fn direction_word(is_rising: Bool) -> Str {
   if is_rising { "rise" } else { "fall" }
 }
 
-test "the report agrees with a check of every pair of edges" (
-  toggles: List<Toggle>,
-  flops: [ModelFlop; 2],
-  window: ModelWindow,
-) {
-  var edges = List<ModelEdge>(), now = 0, text = "net clk\nnet a\nnet b\n"
+fn model_edges(toggles: [Toggle]) -> List<ModelEdge> {
+  var edges = List<ModelEdge>(), now = 0
   for toggle in toggles {
     now += toggle.gap
     is_rising = edges.count(edge => edge.net == toggle.net) % 2 == 0
     edges.push(ModelEdge { time: now, net: toggle.net, is_rising })
-    text.add("{now} {toggle.net.name} {direction_word(is_rising)}\n")
   }
 
-  with_tool(() => {
-    var block = ""
-    for at, flop in flops {
-      block.add(
-        "flop f{at} DFF {direction_word(flop.is_rising)} {flop.clock.name} {flop.data.name} q\n"
-      )
+  edges
+}
+
+// Tries a data edge with every active clock edge, on each side that it's on.
+fn model_worst_pair(
+  edges: [ModelEdge],
+  flop: ModelFlop,
+  window: ModelWindow,
+  time: Int,
+) -> ModelPair? {
+  var pairs = List<ModelPair>()
+  for tick in edges.filter(edge => edge.net == flop.clock and edge.is_rising == flop.is_rising) {
+    clock = tick.time
+    if time <= clock {
+      pairs.push(ModelPair { clock, side: "setup", slack: clock - time - window.setup })
     }
 
-    write_file("block.net", block)
-    write_file("corners.txt", "corner c tt 1 25\nwindow DFF {window.setup} {window.hold}\n")
-    Exec.register("/bin/sim", writing("{text}end {edges.size}\n"))
-    result = run_command(sweep_command)
-    lines = result.stdout.lines()
-
-    slacks = flops.map(flop => model_slacks(edges, flop, window))
-    if slacks.flat_map(pairs => pairs.map(pair => pair.1)).min() is some(worst) {
-      expect lines[0]
-        == "corner c: {if worst < 0 { "fail" } else { "pass" }}, worst slack {worst} ps"
-      expect result.exit_code == if worst < 0 { 1 } else { 0 }
-    } else {
-      expect result.exit_code == 3
+    if time >= clock {
+      pairs.push(ModelPair { clock, side: "hold", slack: time - clock - window.hold })
     }
+  }
 
-    for at, flop in flops {
-      var expected = List<Text>()
-      for edge in edges.filter(edge => edge.net == flop.data) {
-        least = slacks[at].filter(pair => pair.0 == edge.time).map(pair => pair.1).min()
-        if least is some(slack) and slack < 0 {
-          expected.push("{slack} ps, {flop.data.name} changes at {edge.time} ps")
-        }
+  pairs.min_by(pair => (pair.slack, -pair.clock, pair.side == "hold"))
+}
+
+// Returns a corner's verdict, and what follows that in the report.
+fn model_report(flops: [ModelFlop], corner: ModelCorner) -> (Verdict, Text) {
+  edges = model_edges(corner.toggles)
+  var slacks = List<Int>(), lines = ""
+  for at, flop in flops {
+    earlier_count = slacks.size
+    for change in edges.filter(edge => edge.net == flop.data) {
+      pair =
+        model_worst_pair(edges, flop, corner.windows[Int(flop.cell)], change.time) else continue
+      slacks.push(pair.slack)
+      if pair.slack < 0 {
+        lines.add("  f{at}: {pair.side} slack {pair.slack} ps, ")
+        lines.add("{flop.data.name} changes at {change.time} ps, ")
+        lines.add("{flop.clock.name} {direction_word(flop.is_rising)}s at {pair.clock} ps\n")
       }
-
-      listed = lines.filter(line => line.starts_with("  f{at}: ") and line.contains(" slack "))
-      expect listed.size == expected.size
-      for index, line in listed { expect line.contains(" slack {expected[index]}") }
     }
+
+    if slacks.size == earlier_count { lines.add("  f{at}: not exercised\n") }
+  }
+
+  worst = slacks.min()
+    else return (:unknown, "no flip-flop had both an active clock edge and a data edge\n")
+  (if worst < 0 { :fail } else { :pass }, "worst slack {worst} ps\n{lines}")
+}
+
+fn set_up_model(flops: [ModelFlop], all_corners: [ModelCorner]) {
+  var block = "", list = ""
+  for at, flop in flops {
+    block.add("flop f{at} {flop.cell.name} {direction_word(flop.is_rising)} ")
+    block.add("{flop.clock.name} {flop.data.name} q\n")
+  }
+
+  for at, corner in all_corners {
+    list.add("corner c{at} tt 1 25\n")
+    for cell in Cell.all {
+      window = corner.windows[Int(cell)]
+      list.add("window {cell.name} {window.setup} {window.hold}\n")
+    }
+
+    lines = model_edges(corner.toggles)
+      .map(edge => "{edge.time} {edge.net.name} {direction_word(edge.is_rising)}\n")
+    text = "net clk\nnet a\nnet b\n{lines.join("")}end {lines.size}\n"
+    Exec.register("/bin/sim", writing(text), ["--corner=c{at}"])
+  }
+
+  write_file("block.net", block)
+  write_file("corners.txt", list)
+}
+
+test "the report agrees with a check of every pair of edges" (
+  flops: [ModelFlop; 3],
+  all_corners: [ModelCorner; 2],
+) {
+  var stdout = "", counts = [0, 0, 0]
+  for at, corner in all_corners {
+    (verdict, details) = model_report(flops, corner)
+    stdout.add("corner c{at}: {verdict.name}, {details}")
+    counts[Int(verdict)] += 1
+  }
+
+  [passed, failed, unknown] = counts
+  (overall, exit_code) = if failed > 0 {
+    ("fail", 1)
+  } else if unknown > 0 {
+    ("unknown", 3)
+  } else {
+    ("pass", 0)
+  }
+
+  stdout.add("overall: {overall} ({passed} pass, {failed} fail, {unknown} unknown)\n")
+
+  with_tool(() => {
+    set_up_model(flops, all_corners)
+    expect run_command(sweep_command) == CommandResult { exit_code, stdout }
   })
 }

@@ -105,7 +105,10 @@ spec fn is_right(outcome: Outcome, flops: [Flop], corner: Corner, trace: Trace) 
     and (every flop in flops { has_no_slack_below(worst, flop, corner, trace) })
     and (any flop in flops { has_slack(worst, flop, corner, trace) })
     and findings.size == flops.size
-    and every at, flop in flops { lists_violations(findings[at], flop, corner, trace) }
+    and every at, flop in flops {
+      lists_violations(findings[at], flop, corner, trace)
+        and (findings[at].worst_slack is not none) == is_exercised(trace, flop)
+    }
 }
 
 // Every corner was simulated to the end, and has no data edge inside any flip-flop's window.

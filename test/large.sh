@@ -34,3 +34,22 @@ corner setup301: fail, worst slack -1 ps
 overall: fail (3 pass, 1 fail, 0 unknown)
 exit 1
 END
+
+# With a setup time of 501 ps, the data edge of every cycle is a violation, and each has to be listed.
+printf 'corner slow ss 0.81 125\nwindow DFF 501 25\n' > corners
+awk 'BEGIN {
+  print "corner slow: fail, worst slack -201 ps"
+  for (n = 0; n < 1000; n++) for (c = n; c < 340000; c += 1000) {
+    lead = c == 333777 ? 300 : 500
+    clock = c * 1000 + 1000
+    printf "  r%d: setup slack %d ps, d%d changes at %d ps, clk rises at %d ps\n",
+      n, lead - 501, n, clock - lead, clock
+  }
+  print "overall: fail (0 pass, 1 fail, 0 unknown)"
+  print "exit 1"
+}' > expected
+
+code=0
+"$PROGRAM" block.net corners --simulator ./sim > out || code=$?
+echo "exit $code" >> out
+cmp expected out
