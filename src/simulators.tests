@@ -117,3 +117,13 @@ test "a simulator that's stopped gets SIGTERM, and SIGKILL 2 s later" {
   _ = sweep([Script { ..script, ignores_signals }])
   expect stopped_at + delay <= Clock.monotonic() - began < stopped_at + delay + 100ms
 }
+
+test "no piece of a trace is lost, however small" {
+  var script = Script {}
+  for piece in "net d\n1234 d rise\nend 1\n".bytes.chunks(each(1..=4)) {
+    script.steps.push(:stdout(piece.utf8_lossy()))
+    script.steps.push(:sleep(1s))
+  }
+
+  expect sweep([script])[0].recording is :complete(found) and found.waves["d"].rises == [1234]
+}
