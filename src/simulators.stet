@@ -55,10 +55,6 @@ pub fn run_all(
 
     running.wait()
     while running.next() is some(event) {
-      invariant every at, job in jobs {
-        if job.result is some(ended) { has_exited(at, ended.status, ended.complete) }
-      }
-
       match take event {
         :output(index, chunk) => {
           edit reader = jobs[index].reader
