@@ -140,7 +140,7 @@ fn main() -> u8 {
       0 => has_reported(options, :pass)
       1 => has_reported(options, :fail)
       3 => has_reported(options, :unknown)
-      2 => simulators.run_all never called and print never called
+      2 => simulators.run_all never called and io.write_stdout never called
       4 => print failed _
       else => false
     }
@@ -159,7 +159,7 @@ fn main() -> u8 {
   }
 
   // Nothing is printed while a simulator runs.
-  claim before print(_) { simulators.run_all returned _ }
+  claim before io.write_stdout(_) { simulators.run_all returned _ }
 
   options = cli.read<Options>("corner-sweep") catch e { return cli.report(e) }
   verdict = sweep(options) catch failure {
