@@ -21,6 +21,9 @@
 4. A corner that crashed, timed out or left a truncated trace is unknown, and never passes.
 5. The overall verdict is pass only if every corner passed.
 6. All corners run at once, and the verdict comes only after every simulator has exited.
+7. Every flip-flop in the netlist is checked at every corner in the list, even one that has
+   another's clock and data.
+8. The exit code is that of the verdict that's printed.
 
 ## Other rules
 - A data edge at the very time of an active clock edge is always a violation, of the longer side of

@@ -20,7 +20,8 @@ A data edge's slack is its distance from an active clock edge, less the setup ti
 before, or the hold time if it comes after. A negative slack is a violation.
 
 ## Formats
-All times are whole picoseconds, up to 10^18. In the two files, `#` starts a comment.
+All times are whole picoseconds, up to 10^18, and lines end with LF or CR LF. In the two files, `#`
+starts a comment.
 
 **The netlist** names the flip-flops. Lines that start with `gate`, `input` or `output` are left to
 the simulator.
@@ -46,16 +47,44 @@ The traces are held in memory, at 8 to 16 bytes an edge. 27 corners of 6 million
 34 s and 1.4 GB.
 
 ## What's proved, and what's tested
-Given the flip-flops, the windows, each trace as it was read and how each simulator ended, it's
-proved that:
-- A corner is unknown if its simulator didn't exit with 0, or its trace was found incomplete, lacks
-  a flip-flop's net or has no pair of edges to check.
+The proofs are about a sweep that runs to its end, and not one that's interrupted, panics or runs
+out of memory. They trust Stet's standard library, as to say how a child process ended.
+
+**The two files.** If they're accepted, there's a flip-flop for each `flop` line and a corner for
+each `corner` line, as written and in order, and no others. Each corner has just the windows that
+follow its line. A netlist with a misspelled keyword is never accepted. That valid files are
+accepted, that repeated names are refused, and the messages are only tested.
+
+**A trace** is only accepted if its lines are nets and edges, and then one `end` line with the exact
+number of edges. So one that lacks its last lines, or has only lost or only gained edges, is never
+accepted. Each net has just the edges that those lines give it. The proof starts from the lines that
+the reader is given. Cutting the output into lines and passing each one on is only tested, and that
+includes an unfinished last line. So are accepting a valid trace, and refusing a net that's declared
+twice or whose edges are out of order or don't alternate.
+
+**The simulators.** None is waited for until all have been started, each gets the time limit that
+was asked for, and the report doesn't begin until all have ended. Each is judged by the exit status
+that was reported for it. What's only tested is that each corner is given its own simulator, with
+the right arguments, and gets that one's output, and that simulators are stopped on time and leave
+nothing running.
+
+**The check.** Given each trace and how its simulator ended:
+- A corner is unknown if its simulator didn't exit with 0 or left its output open, or its trace
+  wasn't accepted, lacks a flip-flop's net or has no pair of edges to check.
 - Any other corner passes exactly when no data edge is inside a window of any flip-flop.
 - Its worst slack is the minimum over all pairs of an active clock edge and a data edge.
-- Every violating data edge is found, and no other.
-- The overall verdict is pass exactly when every corner passed.
+- Each violating data edge is found once for each flip-flop, and no other is. It's paired with the
+  clock edge that it violates most, or the later of two that it violates equally.
+- The overall verdict is pass exactly when every corner passed, and fail exactly when any failed.
 
-The rest is only tested: reading the two files and the traces, which includes noticing that a trace
-is truncated; running the simulators at once, ending them on time and waiting for all of them before
-the verdict; and turning the results into the printed report and the exit code. The report's slacks
-and violations are compared with a check of every pair of edges, on generated traces.
+**The report and the exit code.** A sweep only exits with 0, 1 or 3 after it has printed the whole
+report, and the code is that of the verdict in the last line. The report has each corner's verdict
+and worst slack, and a line for every violation that was found, however many there are. So 0 means
+that every corner's simulator ended well with a complete trace, in which every flip-flop met its
+timing. An exit with 2 has started no simulator, and one with 4 has failed to write. The proof
+starts once the command line has been read, so it leaves out `--help`, which exits with 0 too. The
+reason and the simulator's message that an unknown corner shows are only tested.
+
+The whole report and the exit code are also compared with a check of every pair of edges, on
+generated netlists, corners and traces. The scripts in test/ run the built program with real
+processes, with a million edges a corner, and with 340,000 violations.
