@@ -94,8 +94,22 @@ spec fn has_reported(options: Options, verdict: Verdict) -> Bool {
   }
 }
 
+spec fn is_signed_off(options: Options) -> Bool {
+  any signoff.judge_all(flops, all_corners, runs) returned _ {
+    are_the_inputs(options, flops, all_corners)
+      and are_the_runs(options, all_corners, runs)
+      and signoff.is_safe(flops, all_corners, runs)
+  }
+}
+
 fn sweep(options: Options) -> Verdict {
   claim if succeeds { has_reported(options, result) }
+  claim if succeeds and result is :pass { is_signed_off(options) }
+  claim if fails :bad_input(_) {
+    simulators.run_all never called and io.write_stdout never called
+  }
+
+  claim if fails :report_lost(_) { print failed _ }
 
   flops = load(options.netlist, netlist.parse)
   all_corners = load(options.corners, text => corners.parse(text, flops))
@@ -133,29 +147,25 @@ fn print(text: Str) {
 }
 
 fn main() -> u8 {
-  // The exit code is that of the verdict that was printed. Without a whole report, it's no
-  // verdict's.
+  // The exit code is that of the verdict that was printed.
   claim cli.read<Options> failed _ or any cli.read<Options>(_) returned options {
     match result {
       0 => has_reported(options, :pass)
       1 => has_reported(options, :fail)
       3 => has_reported(options, :unknown)
-      2 => simulators.run_all never called and io.write_stdout never called
-      4 => print failed _
-      else => false
+      else => result is 2 | 4
     }
   }
+
+  // The other two codes never take a verdict's place.
+  claim if result == 2 { simulators.run_all never called }
+  claim if result == 2 { cli.read<Options> failed _ or io.write_stdout never called }
+  claim if result == 4 { cli.read<Options> failed _ or print failed _ }
 
   // A build that trusts an exit code of 0 never ships a block that was left unchecked or misses
   // timing.
   claim cli.read<Options> failed _ or any cli.read<Options>(_) returned options {
-    if result == 0 {
-      any signoff.judge_all(flops, all_corners, runs) returned _ {
-        are_the_inputs(options, flops, all_corners)
-          and are_the_runs(options, all_corners, runs)
-          and signoff.is_safe(flops, all_corners, runs)
-      }
-    }
+    if result == 0 { is_signed_off(options) }
   }
 
   // Nothing is printed while a simulator runs.

@@ -99,7 +99,10 @@ fn expect_sweep(verdicts: [Verdict], overall: Str, exit_code: Int) {
         :pass => (writing(trace_with_change_at(900)), "pass, worst slack 40 ps")
         :fail => (
           writing(trace_with_change_at(950)),
-          "fail, worst slack -10 ps\n  r: setup slack -10 ps, d changes at 950 ps, clk rises at 1000 ps",
+          """
+            fail, worst slack -10 ps
+              r: setup slack -10 ps, d changes at 950 ps, clk rises at 1000 ps
+            """,
         )
         :unknown => (Script { code: 9 }, "unknown, the simulator exited with code 9")
       }

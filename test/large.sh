@@ -35,7 +35,7 @@ overall: fail (3 pass, 1 fail, 0 unknown)
 exit 1
 END
 
-# With a setup time of 501 ps, the data edge of every cycle is a violation, and each has to be listed.
+# With a setup time of 501 ps, every data edge is a violation, and each has to be listed.
 printf 'corner slow ss 0.81 125\nwindow DFF 501 25\n' > corners
 awk 'BEGIN {
   print "corner slow: fail, worst slack -201 ps"
