@@ -161,6 +161,21 @@ test "bad input is refused before any simulator starts" {
   })
 }
 
+test "a lone CR can't hide a flip-flop or a corner that would fail" {
+  (file, text) = each(
+    ("block.net", "flop r DFF rise clk d q\n# a race\rflop s DFF rise clk clk q\n"),
+    ("corners.txt", "corner fast ff 1 0\nwindow DFF 1 1 #\rcorner slow ss 1 0\rwindow DFF 999 1\r"),
+  )
+  with_tool(() => {
+    script_corners(writing(trace_with_change_at(900)), writing(trace_with_change_at(900)))
+    write_file(file, text)
+    expect run_command(sweep_command) == CommandResult {
+      exit_code: 2,
+      stderr: "corner-sweep: {file}:2: a line has to end with LF or CR LF\n",
+    }
+  })
+}
+
 test "a pass that nobody could read doesn't exit with 0" {
   with_tool(() => {
     script_corners(writing(trace_with_change_at(900)), writing(trace_with_change_at(900)))
