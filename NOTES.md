@@ -38,6 +38,8 @@
   the reason, and the last line of its simulator's standard error.
 - A mistake in either file stops the sweep before any simulator starts. That includes a repeated
   name, a missing window, and a file with no flip-flops or no corners.
+- A lone CR, a form feed or another of Unicode's line breaks in the middle of a line is such a
+  mistake, even in a comment.
 - A simulator is stopped at its time limit, or at the first line that isn't part of a valid trace or
   is over 1 MiB with its line break. It gets SIGTERM, and SIGKILL 2 s later.
 - Blank lines in a trace are skipped.

@@ -46,3 +46,7 @@ test "a corner list is refused, or has every corner that an editor shows" (layou
 
   expect all.map(corner => (corner.name, corner.windows.size)) == [("a", 1), ("b", 1)]
 }
+
+test "a page break or a doubled CR hides nothing, and is accepted" {
+  expect split("a\r\r\n\u{c}\n\u{c}b\r").map(statement => statement.words) == [["a"], ["b"]]
+}
