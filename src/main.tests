@@ -72,6 +72,10 @@ test "a corner that crashed, timed out or was cut short is unknown" {
       "the simulator exited with code 7\n  simulator: out of memory",
     ),
     (Script { steps: [:stdout(clean), :sleep(11s)] }, "the simulator timed out"),
+    (
+      Script { steps: [:sleep(11s), :stdout("Received SIGTERM\n")], ignores_signals: true },
+      "the simulator timed out",
+    ),
     (writing(clean.trim_suffix("end 2\n")), "the trace is truncated"),
     (Script {}, "the trace is truncated"),
     (Script { runnable: false }, "the simulator couldn't be run"),
