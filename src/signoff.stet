@@ -111,6 +111,20 @@ spec fn is_right(outcome: Outcome, flops: [Flop], corner: Corner, trace: Trace) 
     }
 }
 
+// The reason that's given for an unknown corner is something that really happened.
+spec fn is_true_of(doubt: Doubt, flops: [Flop], run: Run) -> Bool {
+  match doubt {
+    :bad_exit(status) => status == run.status and status is not :exited(0)
+    :output_left_open => not run.is_output_whole
+    :bad_trace(problem) => run.recording is :unusable(found) and found == problem
+    :missing_net(net) => run.recording is :complete(trace)
+      and not trace.waves.has(net)
+      and any flop in flops { net == flop.clock or net == flop.data }
+    :nothing_exercised => run.recording is :complete(trace)
+      and every flop in flops { not is_exercised(trace, flop) }
+  }
+}
+
 // Every corner was simulated to the end, and has no data edge inside any flip-flop's window.
 pub spec fn is_safe(flops: [Flop], corners: [Corner], runs: [Run]) -> Bool {
   every at, corner in corners {
@@ -141,6 +155,10 @@ fn judge(flops: [Flop], corner: Corner, run: Run) -> Outcome {
   } else {
     result.verdict() is :unknown
   }
+
+  // The reason is true, and nothing that a simulator writes hides that it ran out of time.
+  claim if result is :unknown(doubt) { is_true_of(doubt, flops, run) }
+  claim if run.status is :timed_out { result is :unknown(:bad_exit(:timed_out)) }
 
   // A simulator is stopped at its first bad line, so that line is the cause of how it ended.
   if run.recording is :unusable(problem) and problem is :malformed(_, _) {
