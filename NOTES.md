@@ -35,7 +35,8 @@
 - Corners and flip-flops are listed in their files' order, and violations by time.
 - Only edges in the trace are checked, so a simulation should run past its last hold window.
 - An unknown corner shows no slack and no violations, even if part of its trace had some. It shows
-  the reason, and the last line of its simulator's standard error.
+  the reason, and the last line in the last 1,000 bytes of its simulator's standard error. If the
+  simulator timed out, that's the reason, whatever it wrote.
 - A mistake in either file stops the sweep before any simulator starts. That includes a repeated
   name, a missing window, and a file with no flip-flops or no corners.
 - A lone CR, a form feed or another of Unicode's line breaks in the middle of a line is such a

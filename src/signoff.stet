@@ -160,7 +160,10 @@ fn judge(flops: [Flop], corner: Corner, run: Run) -> Outcome {
   claim if result is :unknown(doubt) { is_true_of(doubt, flops, run) }
   claim if run.status is :timed_out { result is :unknown(:bad_exit(:timed_out)) }
 
-  // A simulator is stopped at its first bad line, so that line is the cause of how it ended.
+  if run.status is :timed_out { return :unknown(:bad_exit(run.status)) }
+
+  // Otherwise a simulator is stopped at its first bad line, so that line is the cause of how it
+  // ended.
   if run.recording is :unusable(problem) and problem is :malformed(_, _) {
     return :unknown(:bad_trace(problem))
   }

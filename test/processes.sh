@@ -20,6 +20,7 @@ echo 'end 2'
 case $corner in
   crash) echo 'bad pointer' >&2; kill -KILL $$ ;;
   stuck) trap '' TERM; hang; wait ;;
+  polite) trap 'echo Received SIGTERM' TERM; hang; wait ;;
   stray) hang ;;
 esac
 END
@@ -48,15 +49,16 @@ eventually() {
 
 is_gone() { ! kill -0 "$(cat "$1")" 2> /dev/null; }
 
-write_corners good crash cut stuck stray
+write_corners good crash cut stuck polite stray
 expect_sweep ./sim 5s <<'END'
 corner good: pass, worst slack 40 ps
 corner crash: unknown, the simulator was killed by signal 9
   simulator: bad pointer
 corner cut: unknown, the trace is truncated
 corner stuck: unknown, the simulator timed out
+corner polite: unknown, the simulator timed out
 corner stray: unknown, the simulator left a process running, which may have had more to write
-overall: unknown (1 pass, 0 fail, 4 unknown)
+overall: unknown (1 pass, 0 fail, 5 unknown)
 exit 3
 END
 is_gone stuck.pid
