@@ -1,6 +1,7 @@
 // corner-sweep NETLIST CORNERS --simulator PROGRAM [--timeout TIME]
 import cli
 import io
+import runtime
 import system
 import ./corners { Corner }
 import ./netlist { Flop }
@@ -72,7 +73,7 @@ spec fn are_the_inputs(options: Options, flops: [Flop], all_corners: [Corner]) -
 
 // These are the runs of those corners, with the simulator and the time limit that were asked for.
 spec fn are_the_runs(options: Options, all_corners: [Corner], runs: [Run]) -> Bool {
-  any simulators.run_all(simulator, path, simulated, timeout) returned ended {
+  any simulators.run_all(simulator, path, simulated, timeout, _) returned ended {
     simulator == options.simulator.setting()
       and path == options.netlist.path()
       and timeout == options.timeout
@@ -102,6 +103,9 @@ spec fn is_signed_off(options: Options) -> Bool {
   }
 }
 
+// The other half is left for lists to grow in, for the check, and for the simulators.
+fn room_for_traces() -> Size { (runtime.read(:memory_limit) else system.no_limit) / 2 }
+
 fn sweep(options: Options) -> Verdict {
   claim if succeeds { has_reported(options, result) }
   claim if succeeds and result is :pass { is_signed_off(options) }
@@ -118,6 +122,7 @@ fn sweep(options: Options) -> Verdict {
     options.netlist.path(),
     all_corners,
     options.timeout,
+    room_for_traces(),
   )
 
   // Checking waits until now, so that it doesn't use up a running simulator's time.

@@ -25,12 +25,16 @@ spec fn has_exited(at: Int, status: exec.ExitStatus, is_output_whole: Bool) -> B
   }
 }
 
-// Returns a Run for each corner, in the same order, once every simulator has exited.
+fn held_bytes(jobs: [Job]) -> Int { jobs.sum(job => job.reader.held_bytes) }
+
+// Returns a Run for each corner, in the same order, once every simulator has exited. `room` is how
+// many bytes of memory their traces may take together.
 pub fn run_all(
   simulator: Setting,
   netlist: Path,
   corners: [Corner],
   timeout: Duration,
+  room: Size,
 ) -> List<Run> {
   claim result.size == corners.size
 
@@ -52,6 +56,9 @@ pub fn run_all(
     invariant every at, job in jobs {
       if job.result is some(ended) { has_exited(at, ended.status, ended.complete) }
     }
+
+    // Whatever the simulators write, no more is read until the traces fit in their room.
+    invariant held_bytes(jobs) <= room
 
     running.wait()
     while running.next() is some(event) {

@@ -3,14 +3,14 @@ import exec { FakeExec, FakeStreams, Script, Scripts }
 with Exec, Scripts = FakeExec.new(), Net = FakeStreams.new()
 
 // Sweeps corners 0, 1 and so on, whose simulators play these scripts, with a limit of an hour.
-fn sweep(scripts: [Script]) -> List<Run> {
+fn sweep(scripts: [Script], room: Size = 1 << 20) -> List<Run> {
   var all = List<Corner>()
   for index, script in scripts {
     Exec.register("/bin/sim", script, ["--corner={index}"])
     all.push(Corner { name: "{index}", process: "ff", voltage: "0.99", temperature: "-40" })
   }
 
-  run_all("/bin/sim", "block.net", all, 1h)
+  run_all("/bin/sim", "block.net", all, 1h, room)
 }
 
 // Writes a trace that has just this net, in two pieces with a pause between them.
@@ -70,7 +70,7 @@ test "each simulator is told its own corner" {
     Corner { name: "slow", process: "ss", voltage: "0.81", temperature: "125" },
     Corner { name: "-x;$y", process: "ff", voltage: "0.99", temperature: "-40" },
   ]
-  _ = run_all("/bin/sim", "my block.net", all, 1h)
+  _ = run_all("/bin/sim", "my block.net", all, 1h, 1 << 20)
   expect Exec.calls.map(words => words.join("|")).sorted() == [
     "/bin/sim|--netlist=my block.net|--corner=-x;$y|--process=ff|--voltage=0.99|--temperature=-40",
     "/bin/sim|--netlist=my block.net|--corner=slow|--process=ss|--voltage=0.81|--temperature=125",
@@ -126,4 +126,39 @@ test "no piece of a trace is lost, however small" {
   }
 
   expect sweep([script])[0].recording is :complete(found) and found.waves["d"].rises == [1234]
+}
+
+type Filler = edges | nets | long_names
+type Minute = Int where 0 <= it <= 5
+data Flood { filler: Filler, start: Minute }
+type Floods = List<Flood> where 1 <= it.size <= 3
+
+// Writes a valid trace that takes over 12,000 bytes to hold, in four pieces, and never ends it.
+fn flooding(flood: Flood) -> Script {
+  var script = Script { steps: [:sleep(1m * flood.start), :stdout("net clk\n")] }
+  for piece in 0..4 {
+    lines = match flood.filler {
+      :edges => "{piece} clk rise\n{piece} clk fall\n".repeat(200)
+      :nets => List.filled_by(40, at => "net n{piece}_{at}\n").join("")
+      :long_names => "net {"n".repeat(3200)}{piece}\n"
+    }
+
+    script.steps.push(:stdout(lines))
+    script.steps.push(:sleep(1m))
+  }
+
+  script.steps.push(:sleep(9h))
+  script
+}
+
+test "traces that outgrow their room are stopped, and cost no other corner its own" (
+  floods: Floods,
+) {
+  began = Clock.monotonic()
+  scripts = [tracing("early", 0s), tracing("late", 20m)] + floods.map(flooding)
+  runs = simulate(only: [], () => sweep(scripts, room: 12_000))
+  expect Clock.monotonic() - began < 21m
+  expect runs[..2].map(nets_of) == [["early"], ["late"]]
+  expect runs[..2].all(run => run.status is :exited(0))
+  expect runs[2..].all(run => run.status is :canceled and run.recording is :unusable(_))
 }

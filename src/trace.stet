@@ -10,6 +10,10 @@ import ./timing { Time }
 // Keeps output that isn't a trace, and has no line breaks, from filling the memory.
 const max_line_bytes = 1 << 20
 
+// About how much memory an edge takes, and a net apart from its name and its edges.
+const edge_bytes = 8
+const net_bytes = 200
+
 pub table Flaw   | message: Str {
   unrecognized   | "expected net NET, TIME NET rise|fall, or end COUNT"
   too_long       | "the line is longer than 1 MiB"
@@ -103,11 +107,13 @@ pub type Reader {
   lines: streams.LineReader,
   waves: Map<Text, Wave> = Map(),
   edge_count: Int = 0,
+  pub readonly held_bytes: Int = 0,  // About how much memory `waves` takes.
   progress: Progress = :reading,
   accepted: ProofOnly<Lines> = proof_only([]),  // The lines so far, which only proofs keep.
 }
   claim are_read_from(@waves, @accepted)
   claim @edge_count == @accepted.count(words => is_edge(words))
+  claim @held_bytes >= @edge_count * edge_bytes + @waves.size * net_bytes
   claim if @progress is :reading { has_only_nets_and_edges(@accepted) }
   claim if @progress is :ended { is_complete(@accepted) }
   // Nothing that comes later makes up for a bad line.
@@ -173,6 +179,7 @@ fn Reader.read_line(edit self) {
     ["net", net] => {
       if @waves.has(net) { fail Flaw.repeated_net }
       @waves[net] = Wave {}
+      @held_bytes += net_bytes + net.size
     }
     ["end", count] => {
       if count.to_int() != @edge_count { fail Flaw.wrong_count }
@@ -184,6 +191,7 @@ fn Reader.read_line(edit self) {
       edit wave = @waves.get(net) else fail Flaw.undeclared_net
       wave.add(time, direction)
       @edge_count += 1
+      @held_bytes += edge_bytes
     }
     else => fail Flaw.unrecognized
   }
