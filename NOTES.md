@@ -24,6 +24,7 @@
 7. Every flip-flop in the netlist is checked at every corner in the list, even one that has
    another's clock and data.
 8. The exit code is that of the verdict that's printed.
+9. A simulator that writes without end doesn't cost the sweep its report.
 
 ## Other rules
 - A data edge at the very time of an active clock edge is always a violation, of the longer side of
@@ -43,6 +44,8 @@
   mistake, even in a comment.
 - A simulator is stopped at its time limit, or at the first line that isn't part of a valid trace or
   is over 1 MiB with its line break. It gets SIGTERM, and SIGKILL 2 s later.
+- When the traces outgrow their memory, the largest is given up, even if its simulator has ended.
+  An edge counts as 8 bytes, and a net as 200 and its name.
 - Blank lines in a trace are skipped.
 - A process that a simulator leaves running is killed, and the corner is unknown.
 - An interrupted sweep kills its simulators, and prints no verdict.

@@ -43,8 +43,14 @@ It has to write **the trace**, and nothing else, to standard output, and exit wi
     TIME NET rise|fall   an edge; those of one net are in order of time, and alternate
     end COUNT            the last line, with the number of edges, and a line break after it
 
+## Memory and time
 The traces are held in memory, at 8 to 16 bytes an edge. 27 corners of 6 million edges each took
 34 s and 1.4 GB.
+
+Together they may take half of the machine's or the container's memory. Past that, as when a
+testbench never finishes, the corner with the largest trace is stopped and is unknown, and the others
+go on. On a shared machine, set a lower limit to take half of, as with `STET_MEMORY=8G`.
+`STET_MEMORY=0` sets none.
 
 ## What's proved, and what's tested
 The proofs are about a sweep that runs to its end, and not one that's interrupted, panics or runs

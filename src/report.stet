@@ -124,6 +124,7 @@ fn describe_doubt(doubt: Doubt) -> Text {
     :output_left_open => "the simulator left a process running, which may have had more to write"
     :bad_trace(:truncated) => "the trace is truncated"
     :bad_trace(:malformed(line_number, flaw)) => "line {line_number} of the trace: {flaw.message}"
+    :bad_trace(:too_large) => "the traces didn't fit in memory, and this was the largest"
     :missing_net(net) => "the trace doesn't have the net {net}"
     :nothing_exercised => "no flip-flop had both an active clock edge and a data edge"
   }

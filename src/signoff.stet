@@ -162,9 +162,10 @@ fn judge(flops: [Flop], corner: Corner, run: Run) -> Outcome {
 
   if run.status is :timed_out { return :unknown(:bad_exit(run.status)) }
 
-  // Otherwise a simulator is stopped at its first bad line, so that line is the cause of how it
-  // ended.
-  if run.recording is :unusable(problem) and problem is :malformed(_, _) {
+  // Otherwise a simulator is only stopped for its trace. One that wrote a bad line may exit before
+  // it can be stopped, and that mustn't change the reason.
+  if run.recording is :unusable(problem)
+      and (run.status is :canceled or problem is :malformed(_, _)) {
     return :unknown(:bad_trace(problem))
   }
 

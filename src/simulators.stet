@@ -73,6 +73,13 @@ pub fn run_all(
         :writable(_) => {}
       }
     }
+
+    // A simulator that never finishes would otherwise take the whole sweep down with it.
+    while held_bytes(jobs) > room {
+      largest = jobs.find_max_by(job => job.reader.held_bytes) else panic("a job holds the bytes")
+      jobs[largest].reader.discard()
+      running.stop(largest)
+    }
   }
 
   var runs = List<Run>()

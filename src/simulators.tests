@@ -160,5 +160,18 @@ test "traces that outgrow their room are stopped, and cost no other corner its o
   expect Clock.monotonic() - began < 21m
   expect runs[..2].map(nets_of) == [["early"], ["late"]]
   expect runs[..2].all(run => run.status is :exited(0))
-  expect runs[2..].all(run => run.status is :canceled and run.recording is :unusable(_))
+  expect runs[2..].all(run => run.status is :canceled and run.recording is :unusable(:too_large))
+}
+
+test "traces that just fit are kept, and otherwise the largest is lost, even if it has ended" {
+  // A net counts as 200 bytes and its name, and an edge as 8.
+  scripts = [
+    Script { steps: [:sleep(1m), :stdout("net a\nend 0\n")] },
+    Script { steps: [:stdout("net b\n5 b rise\nend 1\n")] },
+  ]
+  expect sweep(scripts, room: 410).map(nets_of) == [["a"], ["b"]]
+
+  runs = sweep(scripts, room: 409)
+  expect nets_of(runs[0]) == ["a"]
+  expect runs[1].status is :exited(0) and runs[1].recording is :unusable(:too_large)
 }

@@ -27,7 +27,7 @@ pub table Flaw   | message: Str {
 }
 
 // Why a trace can't be used.
-pub type Problem = truncated | malformed(line_number: Int, flaw: Flaw)
+pub type Problem = truncated | malformed(line_number: Int, flaw: Flaw) | too_large
 
 // The edges of one net. The two directions are kept apart, so that all the flip-flops on a clock
 // can search one list.
@@ -130,6 +130,17 @@ pub fn Reader.feed(edit self, take chunk: List<u8>) { @read_lines(chunk, is_last
 
 // Returns true once no further input could make the trace usable.
 pub fn Reader.is_rejected(self) -> Bool { @progress is :rejected(_) }
+
+// Gives up on the trace, to free its memory.
+pub fn Reader.discard(edit self) {
+  claim @is_rejected() and @held_bytes == 0
+
+  if not @is_rejected() { @progress = :rejected(:too_large) }
+  @waves = Map()
+  @edge_count = 0
+  @held_bytes = 0
+  @accepted = proof_only([])
+}
 
 pub fn Reader.finish(take self) -> Trace fails Problem {
   claim if succeeds { old @progress is :ended and result.source == old @accepted }
