@@ -10,7 +10,20 @@
   for each type of flip-flop.
 - **Does a trace that exercises nothing pass?** If no flip-flop has both an active clock edge and a
   data edge, there's no worst slack, and the corner is unknown. If only some lack them, the report
-  names those, and the corner can still pass.
+  names those, and the corner can still pass, with exit code 0. That's so even for a flip-flop whose
+  clock never ticks, and a build that reads only the exit code won't notice. Such a corner could be
+  unknown instead.
+- **Should a negative setup or hold time shrink the window from the other side?** Taken as no, by
+  the spec's words. With a setup of 60 and a hold of -20, an edge 10 ps before the clock fails here,
+  though Verilog's `$setuphold` would allow it.
+- **Should a trace have to reach a given time?** It needn't, so a simulation that stops early passes
+  if its wrapper still writes the end line and exits with 0. The corner list could name that time.
+- **Should the two files have to end with a line break?** They needn't, so a corner list that's cut
+  from `window DFF 60 250` to `window DFF 60 25` is accepted. One that's cut between lines could
+  only be noticed with an end line.
+- **May a simulator's helper outlive it for a moment?** Taken as no, so a wrapper that logs through
+  `2> >(tee log)` can make its corners unknown. They could get 2 s, but then nobody would see how a
+  simulator that was put in the background had ended.
 - **What's the overall verdict when it isn't pass?** Fail if any corner failed, or else unknown.
 
 ## Rules that must always hold

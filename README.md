@@ -43,6 +43,13 @@ It has to write **the trace**, and nothing else, to standard output, and exit wi
     TIME NET rise|fall   an edge; those of one net are in order of time, and alternate
     end COUNT            the last line, with the number of edges, and a line break after it
 
+Take care with a wrapper script:
+- **It has to fail if your simulator does.** In `sim | convert`, a crash is hidden unless the script
+  has `set -o pipefail`, and the part that was simulated may then pass.
+- It has to wait for all that it starts, even a `tee`, or the corner is unknown.
+- Each simulator opens the netlist again. So that has to be an ordinary file, not a pipe or
+  /dev/stdin, and mustn't change during the sweep.
+
 ## Memory and time
 The traces are held in memory, at 8 to 16 bytes an edge. 27 corners of 6 million edges each took
 34 s and 1.4 GB.
@@ -50,7 +57,11 @@ The traces are held in memory, at 8 to 16 bytes an edge. 27 corners of 6 million
 Together they may take half of the machine's or the container's memory. Past that, as when a
 testbench never finishes, the corner with the largest trace is stopped and is unknown, and the others
 go on. On a shared machine, set a lower limit to take half of, as with `STET_MEMORY=8G`.
-`STET_MEMORY=0` sets none.
+`STET_MEMORY=0` sets none. That limit doesn't cover the check, which needs about 40 more bytes for
+each edge of the busiest data net, or the violations that it finds.
+
+One core reads all the traces, at about 5 million edges a second. If the simulators together write
+faster, they have to wait, and that counts toward their time limits.
 
 ## What's proved, and what's tested
 The proofs are about a sweep that runs to its end, and not one that's interrupted, panics or runs
