@@ -55,8 +55,8 @@ The traces are held in memory, at 8 to 16 bytes an edge. 27 corners of 6 million
 34 s and 1.4 GB.
 
 Together they may take half of the machine's or the container's memory. Past that, as when a
-testbench never finishes, the corner with the largest trace is stopped and is unknown, and the others
-go on. On a shared machine, set a lower limit to take half of, as with `STET_MEMORY=8G`.
+testbench never finishes, the corner with the largest trace is stopped and is unknown, and the
+others go on. On a shared machine, set a lower limit to take half of, as with `STET_MEMORY=8G`.
 `STET_MEMORY=0` sets none. That limit doesn't cover the check, which needs about 40 more bytes for
 each edge of the busiest data net, or the violations that it finds.
 
@@ -70,7 +70,8 @@ out of memory. They trust Stet's standard library, as to say how a child process
 **The two files.** If they're accepted, there's a flip-flop for each `flop` line and a corner for
 each `corner` line, as written and in order, and no others. Each corner has just the windows that
 follow its line. A netlist with a misspelled keyword is never accepted. That valid files are
-accepted, that repeated names are refused, and the messages are only tested.
+accepted, that repeated names and other kinds of line break are refused, and the messages are only
+tested.
 
 **A trace** is only accepted if its lines are nets and edges, and then one `end` line with the exact
 number of edges. So one that lacks its last lines, or has only lost or only gained edges, is never
@@ -81,13 +82,15 @@ twice or whose edges are out of order or don't alternate.
 
 **The simulators.** None is waited for until all have been started, each gets the time limit that
 was asked for, and the report doesn't begin until all have ended. Each is judged by the exit status
-that was reported for it. What's only tested is that each corner is given its own simulator, with
-the right arguments, and gets that one's output, and that simulators are stopped on time and leave
-nothing running.
+that was reported for it. No more output is read until the traces fit in their share of memory, by
+the program's own estimate of their size. What's only tested is that each corner is given its own
+simulator, with the right arguments, and gets that one's output, that simulators are stopped on time
+and leave nothing running, and which trace is given up when memory is short.
 
 **The check.** Given each trace and how its simulator ended:
 - A corner is unknown if its simulator didn't exit with 0 or left its output open, or its trace
-  wasn't accepted, lacks a flip-flop's net or has no pair of edges to check.
+  wasn't accepted, lacks a flip-flop's net or has no pair of edges to check. Its reason is one of
+  those that's true of it, and a timeout is always named.
 - Any other corner passes exactly when no data edge is inside a window of any flip-flop.
 - Its worst slack is the minimum over all pairs of an active clock edge and a data edge.
 - Each violating data edge is found once for each flip-flop, and no other is. It's paired with the
@@ -96,12 +99,16 @@ nothing running.
 
 **The report and the exit code.** A sweep only exits with 0, 1 or 3 after it has printed the whole
 report, and the code is that of the verdict in the last line. The report has each corner's verdict
-and worst slack, and a line for every violation that was found, however many there are. So 0 means
-that every corner's simulator ended well with a complete trace, in which every flip-flop met its
-timing. An exit with 2 has started no simulator, and one with 4 has failed to write. The proof
-starts once the command line has been read, so it leaves out `--help`, which exits with 0 too. The
-reason and the simulator's message that an unknown corner shows are only tested.
+and worst slack, and a line for every violation that was found, however many there are. An exit with
+2 has started no simulator, and one with 4 has failed to write. The proof starts once the command
+line has been read, so it leaves out `--help`, which exits with 0 too. The wording of an unknown
+corner's reason, and its simulator's message, are only tested.
+
+So 0 means that every simulator ended well, and that each corner has a complete trace with no
+violation in it. That it's the trace which the corner's simulator wrote is only tested. Nor does 0
+mean that every flip-flop was tried: one with no active clock edge or no data edge is listed as
+"not exercised", and doesn't stop a pass.
 
 The whole report and the exit code are also compared with a check of every pair of edges, on
 generated netlists, corners and traces. The scripts in test/ run the built program with real
-processes, with a million edges a corner, and with 340,000 violations.
+processes, with a million edges a corner, with 340,000 violations, and with a trace that never ends.
